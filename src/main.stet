@@ -1,7 +1,8 @@
 // publisher COMMAND --sightings FILE --sensitive FILE --state FOLDER
 //
 // Keeps a public portal in step with a database's sightings, without giving away where sensitive
-// species are. PORTAL_URL says where the portal is.
+// species are. PORTAL_URL says where the portal is, and PORTAL_TOKEN is the token for
+// changing it.
 import cli
 import error
 import io
@@ -10,6 +11,7 @@ import system
 import ./ledger
 import ./policy
 import ./portal
+import ./publish { Publisher }
 import ./report
 import ./sensitive
 import ./sightings
@@ -26,23 +28,26 @@ data Options {
 }
 
 type Command =
-  | plan  // list the changes that are needed, and send nothing
+  | plan     // list the changes that are needed, and send nothing
+  | publish  // send them, with the token in PORTAL_TOKEN, and check the public copies
 
 Options is cli.Cli { state as "--state FOLDER", command as "COMMAND" }
 
-type Failure = bad_input(Text) | portal_unreadable(Text)
+data BadInput { message: Text }
 
 fn read_table<T: Owned>(file: Path, name: Str, parse: fn(Str) -> T fails table_file.Invalid) -> T {
   parse(io.read_text(file)) catch e {
-    fail Failure.bad_input(match e {
-      io.Error(reason) => "{reason}"
-      table_file.Invalid(invalid) => "{name}: {invalid.message}"
-    })
+    fail BadInput {
+      message: match e {
+        io.Error(reason) => "{reason}"
+        table_file.Invalid(invalid) => "{name}: {invalid.message}"
+      },
+    }
   }
 }
 
 fn run(options: Options) -> u8 {
-  url = settings.url("PORTAL_URL") else fail Failure.bad_input("PORTAL_URL isn't set")
+  url = settings.url("PORTAL_URL") else fail BadInput { message: "PORTAL_URL isn't set" }
   reader = portal.reader(url)
 
   // The inputs are read after the lock is taken, so a run that had to wait doesn't use stale ones.
@@ -53,9 +58,24 @@ fn run(options: Options) -> u8 {
   targets = policy.targets(edit remembered, exported, list)
   report.print_strays(targets, exported)
 
-  copies = reader.copies() catch e { fail Failure.portal_unreadable(e.operator_message()) }
-  report.print_plan(survey.compare(targets, copies))
-  0
+  match options.command {
+    :plan => {
+      report.print_plan(survey.read(reader, targets))
+      0
+    }
+    :publish => {
+      writer = portal.writer(url)
+
+      // An identifier or a square that went out unsaved would be chosen anew after a crash.
+      folder.save(remembered)
+      conclude(Publisher { reader, writer }.publish(targets))
+    }
+  }
+}
+
+fn conclude(seen: survey.Survey) -> u8 {
+  report.print_findings(seen)
+  seen.verdict().exit_code
 }
 
 fn report_error(exit_code: u8, message: Str) -> u8 {
@@ -66,8 +86,9 @@ fn main() -> u8 {
   options = cli.read<Options>("publisher") catch e { return cli.report(e) }
   run(options) catch failure {
     match failure {
-      Failure(:portal_unreadable(why)) => report_error(3, "can't read the portal: {why}")
-      Failure(:bad_input(message)) => report_error(2, message)
+      survey.Unreadable(e) =>
+        report_error(3, "can't read the portal, so nothing is verified: {e.why}")
+      BadInput(e) => report_error(2, e.message)
       ledger.Damaged(e) => report_error(2, "the ledger is damaged, so restore it: {e.message}")
       io.Error(e) => report_error(2, "{e}")
       settings.Invalid(e) => report_error(2, "{e}")

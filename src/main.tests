@@ -2,12 +2,24 @@
 import json
 import server/scenarios {
   CommandResult, FakeResponse, PeerRequest, Peers, peer_address, run_command, set_peer, write_file,
+  read_file, remove_file,
 }
 
 // ## The fake portal
 
-// `records` has each public copy as JSON, by its identifier.
-shared type FakePortal { records: Map<Text, Text> = Map() }
+// What the portal does with a write to a record that's stuck.
+type Stuck = ignores | refuses | merges
+
+shared type FakePortal {
+  // Each public copy as JSON, by its identifier.
+  records: Map<Text, Text> = Map(),
+  // Each write in a few words, such as "Cyathea blurred" or "withdrawn".
+  writes: List<Text> = [],
+  // The identifiers that have ever been written, and the square that each has shown.
+  ids: Set<Text> = Set(),
+  squares: Map<Text, Text> = Map(),
+  stuck: Map<Text, Stuck> = Map(),
+}
 
 FakePortal is Peers {
   fn respond(edit self, request: PeerRequest) -> FakeResponse {
@@ -16,9 +28,52 @@ FakePortal is Peers {
         expect request.header("authorization") is none  // It has to look as the public does.
         page_after(@records, request.query.get("after") else "")
       }
+      _ if request.header("authorization") != "Bearer placeholder" => FakeResponse { status: 401 }
+      ["PUT", "api", "records", id] => @write(id, request.body)
+      ["DELETE", "api", "records", id] => @write(id, none)
       else => FakeResponse { status: 404 }
     }
   }
+}
+
+fn FakePortal.write(edit self, id: Str, body: Text?) -> FakeResponse {
+  match @stuck.get(id) {
+    some(:ignores) => return FakeResponse { status: 204 }
+    some(:refuses) => return FakeResponse { status: 409 }
+    else => {}
+  }
+
+  _ = @ids.add(id)
+  some(record) = body else {
+    @writes.push("withdrawn")
+    return FakeResponse { status: if @records.swap_remove(id) is none { 404 } else { 204 } }
+  }
+
+  @writes.push(summary(record))
+  if field(record, "square") is some(square) {
+    expect @squares.get_or_insert(id, square) == square
+    expect field(record, "point") is none and field(record, "locality") is none
+  }
+
+  kept = if @stuck.get(id) == :merges { @records.get(id) } else { none }
+  @records[id] = if kept is some(earlier) and field(earlier, "locality") is some(notes) {
+    "{record.trim_suffix("\}")},\"locality\":{notes}\}"
+  } else {
+    record
+  }
+
+  FakeResponse { status: 204 }
+}
+
+// Returns a field of a record, as JSON.
+fn field(record: Str, name: Str) -> Text? {
+  fields = json.try_decode<Map<Text, json.RawJson>>(record) else panic("a record is an object")
+  (try fields.get(name)).json()
+}
+
+fn summary(record: Str) -> Text {
+  taxon = field(record, "taxon") else panic("a record has a taxon")
+  "{taxon.trim_chars("\"")} {if field(record, "point") is none { "blurred" } else { "exact" }}"
 }
 
 fn page_after(records: Map<Text, Text>, cursor: Str) -> FakeResponse {
@@ -46,7 +101,7 @@ fn set_sensitive(rows: [Str]) {
 }
 
 fn with_portal(story: fn()) {
-  variables: [Str] = ["PORTAL_URL={peer_address("portal")}/api"]
+  variables: [Str] = ["PORTAL_URL={peer_address("portal")}/api", "PORTAL_TOKEN=placeholder"]
   scenarios.run(main, autostart: false, settings: variables, () => {
     set_sightings([frog, fern, bird])
     set_sensitive(["Atelopus varius,blur"])
@@ -58,14 +113,27 @@ fn command(name: Str) -> CommandResult {
   run_command("{name} --sightings sightings.csv --sensitive sensitive.csv --state state")
 }
 
+fn publish_all() { expect command("publish").exit_code == 0 }
+
+fn public_records() -> List<Text> {
+  Peers.records.values().map(record => summary(record)).sorted()
+}
+
+fn id_of(taxon: Str) -> Text {
+  Peers.records.keys().first_where(id => Peers.records[id].contains(taxon))
+    else panic("it's public")
+}
+
 // ## Planning
 
-test "a plan lists the changes" {
+test "a plan lists the changes, and makes none" {
   with_portal(() => {
     set_sensitive(["Atelopus varius,withhold"])
     expect command("plan") == CommandResult {
       stdout: "Hide first: 0 changes\nThen add: 2 changes\n  publish fern\n  publish bird\n",
     }
+
+    expect Peers.writes.is_empty() and read_file("state/ledger.json") is none
   })
 }
 
@@ -87,5 +155,136 @@ test "a portal that can't be read isn't taken for an empty one" {
     set_peer("portal", each(:down, :stall, :status(404), :status(500)))
     run = command("plan")
     expect run.exit_code == 3 and run.stdout == ""
+  })
+}
+
+// ## Publishing
+
+const toad = "frog,monday,Rhinella,2026-03-14,9.748917,-83.753428,under the bridge"
+
+// Publishes monday's outing in full, and then identifies its toad as a rare frog.
+fn discover_frog() {
+  set_sightings([toad, fern, bird])
+  publish_all()
+  Peers.writes.clear()
+  set_sightings([frog, fern, bird])
+}
+
+test "an outing with a sensitive sighting is blurred, and a second run has nothing to send" {
+  with_portal(() => {
+    publish_all()
+    expect public_records() == ["Atelopus varius blurred", "Cyathea blurred", "Turdus grayi exact"]
+    expect not Peers.records.values().any(record => record.contains("day"))
+    expect command("publish")
+      == CommandResult { stdout: "Checked 3 public records: 0 exposed, 0 unknown, 0 behind\n" }
+    expect Peers.writes.size == 3
+  })
+}
+
+test "a rare name isn't shown until its whole outing is blurred" {
+  with_portal(() => {
+    discover_frog()
+    publish_all()
+    expect Peers.writes[..2].sorted() == ["Cyathea blurred", "Rhinella blurred"]
+    expect Peers.writes[2..] == ["Atelopus varius blurred"]
+    expect Peers.ids.size == 3
+  })
+}
+
+test "a companion that stays exact is reported, and nothing is added until it's hidden" {
+  with_portal(() => {
+    discover_frog()
+    id = id_of("Cyathea")
+    Peers.stuck[id] = each(Stuck.ignores, Stuck.refuses)
+    run = command("publish")
+    expect run.exit_code == 1
+    expect run.stdout.ends_with("""
+      Held back until nothing is exposed: 1 change
+      BEHIND frog ({id_of("Rhinella")}) is missing or out of date
+      EXPOSED fern ({id}) shows its exact place, but should be blurred
+      Checked 3 public records: 1 exposed, 0 unknown, 1 behind\n
+      """)
+    expect Peers.writes == ["Rhinella blurred"]
+
+    Peers.stuck.clear()
+    publish_all()
+  })
+}
+
+test "notes that the portal keeps on a blurred record are reported, and then withdrawn" {
+  with_portal(() => {
+    discover_frog()
+    id = id_of("Cyathea")
+    Peers.stuck[id] = :merges
+    run = command("publish")
+    expect run.exit_code == 1 and run.stdout.contains("EXPOSED fern ({id}) has fields")
+
+    publish_all()
+    expect not Peers.records[id].contains("bridge")
+  })
+}
+
+test "a record that's withdrawn and restored is just as it was" {
+  with_portal(() => {
+    publish_all()
+    before = copy Peers.records
+    if each(true, false) {
+      set_sensitive(["Atelopus,withhold"])
+    } else {
+      set_sightings([fern, bird])
+    }
+
+    publish_all()
+    expect public_records() == ["Cyathea blurred", "Turdus grayi exact"]
+
+    set_sensitive(["Atelopus,blur"])
+    set_sightings([bird, fern, frog])
+    publish_all()
+    expect Peers.records == before
+  })
+}
+
+test "a blurred record keeps its square when it's moved, even after a time of being exact" {
+  with_portal(() => {
+    publish_all()
+    before = copy Peers.records
+    set_sensitive([])
+    publish_all()
+    expect public_records() == ["Atelopus varius exact", "Cyathea exact", "Turdus grayi exact"]
+
+    set_sensitive(["Atelopus,blur"])
+    set_sightings([frog.replace("9.748917", "9.812345"), fern, bird])
+    run = command("publish")
+    expect run.exit_code == 0 and Peers.records == before
+    expect run.stdout.starts_with("Note: frog keeps its first square, but is now outside it\n")
+  })
+}
+
+test "without its ledger, it doesn't publish anything a second time" {
+  with_portal(() => {
+    publish_all()
+    saved = read_file("state/ledger.json") else panic("it was saved")
+    remove_file("state/ledger.json")
+    run = command("publish")
+    expect run.exit_code == 1 and run.stdout.contains("UNKNOWN {id_of("Cyathea")}")
+
+    write_file("state/ledger.json", saved[..40])
+    expect command("publish").exit_code == 2
+
+    write_file("state/ledger.json", saved)
+    publish_all()
+    expect Peers.writes.size == 3
+  })
+}
+
+test "it stops sending to a portal that turns every write away" {
+  with_portal(() => {
+    rows = List.filled_by(70, number => "{number}{bird}")
+    set_sightings(rows.map(row => row[..]))
+    run = run_command(
+      "PORTAL_TOKEN=wrong publish --sightings sightings.csv --sensitive sensitive.csv --state state"
+    )
+    expect run.exit_code == 4 and run.stdout.count("failed: status 401") == 64
+    expect run.stdout.contains("  6 changes not sent, as the portal is unavailable\n")
   })
 }

@@ -1,6 +1,7 @@
 // The folder that's kept between runs. It's private, since the ledger says which outing each public
 // record is from.
 import io
+import json
 import ./ledger { Ledger }
 
 // Other runs wait for as long as this exists, so that their calls to the portal can't interleave.
@@ -17,4 +18,8 @@ pub fn State.load(self) -> Ledger {
   }
 
   ledger.decode(saved)
+}
+
+pub fn State.save(self, updated: Ledger) {
+  io.save_private("{@folder}/ledger.json", json.encode(updated))
 }

@@ -1,6 +1,7 @@
 // One reading of all the public copies, set beside what they should be.
-import ./changes { Change, Comparison }
+import ./changes { Change, Comparison, copy_of, is_safe }
 import ./policy { Target }
+import ./portal { Reader }
 import ./record { PublicCopy }
 
 pub data Survey {
@@ -10,7 +11,13 @@ pub data Survey {
   unknown_ids: List<Text>,
 }
 
-pub fn compare(targets: [Target], copies: Map<Text, PublicCopy>) -> Survey {
+pub data Unreadable { why: Text }
+
+pub fn read(reader: Reader, targets: [Target]) -> Survey {
+  compare(targets, reader.copies() catch e { fail Unreadable { why: e.operator_message() } })
+}
+
+fn compare(targets: [Target], copies: Map<Text, PublicCopy>) -> Survey {
   claim result.comparisons.size == targets.size
   claim every at, target in targets {
     result.comparisons[at] == Comparison { target, shown: copies.get(key_of(target)) }
@@ -27,3 +34,28 @@ fn key_of(target: Target) -> Text { "{target.public_id}" }
 
 pub fn Survey.hiding(self) -> List<Change> { @comparisons.filter_map(one => one.hiding()) }
 pub fn Survey.adding(self) -> List<Change> { @comparisons.filter_map(one => one.adding()) }
+
+// True if nothing is public that shouldn't be, or that can't be accounted for.
+pub fn Survey.is_clear(self) -> Bool {
+  claim result
+    == (@unknown_ids.is_empty()
+      and every one in @comparisons { is_safe(one.shown, one.target.record) })
+
+  @unknown_ids.is_empty() and @comparisons.all(one => one.exposure() is none)
+}
+
+pub table Verdict | exit_code: u8 {
+  up_to_date      | 0
+  exposed         | 1
+  behind          | 4
+}
+
+pub fn Survey.verdict(self) -> Verdict {
+  claim (result is :exposed) == not @is_clear()
+  claim (result is :up_to_date)
+    == (@unknown_ids.is_empty()
+      and every one in @comparisons { one.shown == copy_of(one.target.record) })
+
+  if not @is_clear() { return :exposed }
+  if @comparisons.all(one => one.is_up_to_date()) { :up_to_date } else { :behind }
+}
