@@ -21,11 +21,14 @@ import ./table_file
 
 // Publishes wildlife records to the portal at PORTAL_URL, hiding where sensitive species are.
 data Options {
-  sightings: cli.File,  // the database's export of all its sightings, as CSV
-  sensitive: cli.File,  // the taxa to blur or withhold, as CSV
-  state: cli.File,      // the private folder that remembers public identifiers and squares
+  sightings: cli.File,       // the database's export of all its sightings, as CSV
+  sensitive: cli.File,       // the taxa to blur or withhold, as CSV
+  state: cli.File,           // the private folder that remembers public identifiers and squares
+  settle: SettleTime = 60s,  // the longest that the portal may take to show a write
   command: Command,
 }
+
+type SettleTime = Duration where it >= 0s, "can't be negative"
 
 type Command =
   | plan     // list the changes that are needed, and send nothing
@@ -50,8 +53,9 @@ fn run(options: Options) -> u8 {
   url = settings.url("PORTAL_URL") else fail BadInput { message: "PORTAL_URL isn't set" }
   reader = portal.reader(url)
 
-  // The inputs are read after the lock is taken, so a run that had to wait doesn't use stale ones.
+  // The inputs are read after the waits, so that they aren't stale.
   folder = state.open(options.state.path())
+  if folder.is_unsettled() { folder.settle(options.settle) }
   exported = read_table(options.sightings.path(), "the sightings", text => sightings.parse(text))
   list = read_table(options.sensitive.path(), "the sensitive list", text => sensitive.parse(text))
   var remembered = folder.load()
@@ -68,7 +72,7 @@ fn run(options: Options) -> u8 {
 
       // An identifier or a square that went out unsaved would be chosen anew after a crash.
       folder.save(remembered)
-      conclude(Publisher { reader, writer }.publish(targets))
+      conclude(Publisher { reader, writer, folder, settle_time: options.settle }.publish(targets))
     }
   }
 }

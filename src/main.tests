@@ -1,8 +1,9 @@
 // These tests run the real main against a fake portal, on a simulated network, disk and clock.
 import json
+import tasks
 import server/scenarios {
   CommandResult, FakeResponse, PeerRequest, Peers, peer_address, run_command, set_peer, write_file,
-  read_file, remove_file,
+  read_file, remove_file, wait, Behavior, set_peer_behavior, start_command,
 }
 
 // ## The fake portal
@@ -19,6 +20,10 @@ shared type FakePortal {
   ids: Set<Text> = Set(),
   squares: Map<Text, Text> = Map(),
   stuck: Map<Text, Stuck> = Map(),
+  // If it's set, the public sees the records as they were, until that time.
+  cache: (Map<Text, Text>, Moment)? = none,
+  // If it's set, the frog's name must never be public beside an exact record from its day.
+  guards_frog: Bool = false,
 }
 
 FakePortal is Peers {
@@ -26,7 +31,13 @@ FakePortal is Peers {
     match request.route {
       ["GET", "api", "records"] => {
         expect request.header("authorization") is none  // It has to look as the public does.
-        page_after(@records, request.query.get("after") else "")
+        visible = if @cache is some((stale, until)) and request.at < until {
+          stale
+        } else {
+          @records
+        }
+
+        page_after(visible, request.query.get("after") else "")
       }
       _ if request.header("authorization") != "Bearer placeholder" => FakeResponse { status: 401 }
       ["PUT", "api", "records", id] => @write(id, request.body)
@@ -60,6 +71,10 @@ fn FakePortal.write(edit self, id: Str, body: Text?) -> FakeResponse {
     "{record.trim_suffix("\}")},\"locality\":{notes}\}"
   } else {
     record
+  }
+
+  if @guards_frog and @records.values().any(shown => shown.contains("Atelopus")) {
+    expect not @records.values().any(shown => shown.contains("03-14") and shown.contains("point"))
   }
 
   FakeResponse { status: 204 }
@@ -109,9 +124,9 @@ fn with_portal(story: fn()) {
   })
 }
 
-fn command(name: Str) -> CommandResult {
-  run_command("{name} --sightings sightings.csv --sensitive sensitive.csv --state state")
-}
+const inputs = "--sightings sightings.csv --sensitive sensitive.csv --state state"
+
+fn command(name: Str) -> CommandResult { run_command("{name} {inputs}") }
 
 fn publish_all() { expect command("publish").exit_code == 0 }
 
@@ -167,6 +182,7 @@ fn discover_frog() {
   set_sightings([toad, fern, bird])
   publish_all()
   Peers.writes.clear()
+  Peers.guards_frog = true
   set_sightings([frog, fern, bird])
 }
 
@@ -281,10 +297,82 @@ test "it stops sending to a portal that turns every write away" {
   with_portal(() => {
     rows = List.filled_by(70, number => "{number}{bird}")
     set_sightings(rows.map(row => row[..]))
-    run = run_command(
-      "PORTAL_TOKEN=wrong publish --sightings sightings.csv --sensitive sensitive.csv --state state"
-    )
+    run = command("PORTAL_TOKEN=wrong publish")
     expect run.exit_code == 4 and run.stdout.count("failed: status 401") == 64
     expect run.stdout.contains("  6 changes not sent, as the portal is unavailable\n")
+  })
+}
+
+// ## Late writes, crashes and other runs
+
+test "it waits for public copies that lag behind" {
+  with_portal(() => {
+    discover_frog()
+    Peers.cache = (Peers.records, Clock.now() + 45s)
+    run = command("publish")
+    expect run.exit_code == 0 and run.stderr.contains("for the portal to settle")
+  })
+}
+
+test "an exact place that lands after its run was killed doesn't outlast the next run" {
+  with_portal(() => {
+    publish_all()
+    before = copy Peers.records
+    set_sensitive([])
+    set_peer_behavior("portal", Behavior { path: "/api/records/", response: :late(25s) })
+    process = start_command("publish {inputs}")
+    wait(2s)
+    process.signal(:kill)
+
+    set_peer("portal", :ok)
+    set_sensitive(["Atelopus,blur"])
+    publish_all()
+    wait(2m)
+    expect Peers.writes.has("Atelopus varius exact") and Peers.records == before
+  })
+}
+
+test "whatever fails in a first run, each sighting gets one identifier" {
+  with_portal(() => {
+    _ = simulate(() => command("publish"))
+    publish_all()
+    wait(2m)
+    expect Peers.ids.size == 3 and Peers.records.size == 3
+  })
+}
+
+test "whatever fails, a rare name is never public beside an exact companion" {
+  with_portal(() => {
+    discover_frog()
+    run = simulate(() => command("publish"))
+    if run.exit_code != 0 { publish_all() }
+    wait(2m)
+    expect public_records() == ["Atelopus varius blurred", "Cyathea blurred", "Turdus grayi exact"]
+    expect Peers.ids.size == 3
+  })
+}
+
+test "whatever fails while a species is off the list, putting it back hides it for good" {
+  with_portal(() => {
+    publish_all()
+    before = copy Peers.records
+    set_sensitive([])
+    _ = simulate(() => command("publish"))
+    set_sensitive(["Atelopus,blur"])
+    publish_all()
+    wait(2m)
+    expect Peers.records == before
+  })
+}
+
+test "several runs at once give each sighting one identifier" {
+  with_portal(() => {
+    Peers.guards_frog = true
+    set_peer("portal", :flaky(30))
+    _ = simulate(only: [], () => tasks.map_index(3, _ => command("publish")))
+
+    set_peer("portal", :ok)
+    publish_all()
+    expect Peers.ids.size == 3 and Peers.records.size == 3
   })
 }

@@ -1,13 +1,14 @@
 // Sends the changes in two rounds: all that hide detail, and then, once the public copies confirm
 // those, all that add it.
 import tasks
-import ./changes { Change }
+import ./changes { Change, copy_of }
 import ./policy { Target }
 import ./portal { Reader, Receipt, Writer }
 import ./report
+import ./state { State }
 import ./survey { Survey }
 
-pub data Publisher { reader: Reader, writer: Writer }
+pub data Publisher { reader: Reader, writer: Writer, folder: read State, settle_time: Duration }
 
 // Returns what the public sees at the end.
 pub fn Publisher.publish(self, targets: [Target]) -> Survey {
@@ -25,14 +26,33 @@ pub fn Publisher.publish(self, targets: [Target]) -> Survey {
   @round("Adding", adding, targets)
 }
 
-// Sends the changes, and reads the public copies again.
+// Sends the changes, and reads the public copies again once none of them can still land.
 fn Publisher.round(self, heading: Str, changes: [Change], targets: [Target]) -> Survey {
   report.print_heading(heading, changes)
 
   // The portal may show when each record changed, and the export's order would group an outing.
   shuffled = changes.sorted_by(change => change.public_id.low)
-  _ = send_all(@writer, shuffled)
+  @folder.mark_unsettled()
+  receipts = send_all(@writer, shuffled)
+
+  if not receipts.any(receipt => receipt.may_land_late) {
+    seen = survey.read(@reader, targets)
+    if shows_accepted(seen, shuffled, receipts) {
+      @folder.mark_settled()
+      return seen
+    }
+  }
+
+  @folder.settle(@settle_time)
   survey.read(@reader, targets)
+}
+
+// False if the public copies lag behind a write that the portal accepted.
+fn shows_accepted(seen: Survey, changes: [Change], receipts: [Receipt]) -> Bool {
+  shown = Map.of(seen.comparisons, one => (one.target.public_id, one.shown))
+  every at, receipt in receipts {
+    receipt.answer is not :accepted or shown[changes[at].public_id] == copy_of(changes[at].record)
+  }
 }
 
 const batch_size = 64
