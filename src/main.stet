@@ -33,6 +33,7 @@ type SettleTime = Duration where it >= 0s, "can't be negative"
 type Command =
   | plan     // list the changes that are needed, and send nothing
   | publish  // send them, with the token in PORTAL_TOKEN, and check the public copies
+  | verify   // just check the public copies, and report what's exposed
 
 Options is cli.Cli { state as "--state FOLDER", command as "COMMAND" }
 
@@ -67,6 +68,7 @@ fn run(options: Options) -> u8 {
       report.print_plan(survey.read(reader, targets))
       0
     }
+    :verify => conclude(survey.read(reader, targets))
     :publish => {
       writer = portal.writer(url)
 

@@ -303,6 +303,51 @@ test "it stops sending to a portal that turns every write away" {
   })
 }
 
+// ## Verifying
+
+test "verify reports what a longer list exposes, and changes nothing" {
+  with_portal(() => {
+    publish_all()
+    expect command("verify").exit_code == 0
+    saved = read_file("state/ledger.json")
+
+    set_sensitive(["Atelopus,withhold", "Turdus,blur"])
+    expect command("verify") == CommandResult {
+      exit_code: 1,
+      stdout: """
+        EXPOSED frog ({id_of("Atelopus")}) is public, but should be withdrawn
+        EXPOSED bird ({id_of("Turdus")}) shows its exact place, but should be blurred
+        Checked 3 public records: 2 exposed, 0 unknown, 0 behind\n
+        """,
+    }
+
+    expect Peers.writes.size == 3 and read_file("state/ledger.json") == saved
+  })
+}
+
+test "verify notices what the portal has lost, or brought back from a backup" {
+  with_portal(() => {
+    discover_frog()
+    backup = copy Peers.records
+    publish_all()
+
+    _ = Peers.records.swap_remove(id_of("Turdus"))
+    expect command("verify").exit_code == 4
+
+    Peers.records = backup
+    expect command("verify").exit_code == 1
+    publish_all()
+    expect command("verify").exit_code == 0
+  })
+}
+
+test "an id from the portal can't forge a line of the report" {
+  with_portal(() => {
+    Peers.records["x"] = `{"id":"x\nChecked"}`
+    expect command("verify").stdout.contains("UNKNOWN x\u{fffd}Checked is public")
+  })
+}
+
 // ## Late writes, crashes and other runs
 
 test "it waits for public copies that lag behind" {
