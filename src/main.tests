@@ -421,3 +421,93 @@ test "several runs at once give each sighting one identifier" {
     expect Peers.ids.size == 3 and Peers.records.size == 3
   })
 }
+
+// ## A model of the spec
+
+table Taxon | text: Str {
+  toad      | "Rhinella"
+  frog      | "Atelopus"
+  orchid    | "Lepanthes"
+}
+
+table Spot | latitude: Str | south: Str {
+  bridge   | "9.748917"    | "9.7"
+  upstream | "9.751111"    | "9.7"
+  ridge    | "9.912345"    | "9.9"
+}
+
+type Slot = Int where 0 <= it <= 3
+type Day = Int where 1 <= it <= 2
+
+// There's one outing on each day.
+data Row { taxon: Taxon, day: Day, spot: Spot, has_notes: Bool }
+
+type Edit = save(Slot, Row) | delete(Slot) | list(Taxon, sensitive.Protection) | delist(Taxon)
+
+data Model {
+  rows: Map<Int, Row> = Map(),
+  listed: Map<Taxon, sensitive.Protection> = Map(),
+  last_exported: Map<Int, Row> = Map(),
+  first_souths: Map<Int, Text> = Map(),
+  ever_public: Set<Int> = Set(),
+}
+
+fn Model.apply(edit self, change: Edit) {
+  match change {
+    :save(slot, row) => @rows[slot] = row
+    :delete(slot) => _ = @rows.swap_remove(slot)
+    :list(taxon, protection) => @listed[taxon] = protection
+    :delist(taxon) => _ = @listed.swap_remove(taxon)
+  }
+}
+
+fn Model.export(self) {
+  rows = @rows.map((slot, row) => {
+    notes = if row.has_notes { "notes" } else { "" }
+    "{slot},outing {row.day},{row.taxon.text},2026-03-0{row.day},{row.spot.latitude},-83.75,{notes}"
+  })
+
+  set_sightings(rows.map(row => row[..]))
+  listings = @listed.map((taxon, protection) => "{taxon.text},{protection.name}")
+  set_sensitive(listings.map(row => row[..]))
+}
+
+// Returns what should be public after a run, as the JSON that follows each record's id.
+fn Model.publish(edit self) -> List<Text> {
+  for slot, row in @rows { @last_exported[slot] = row }
+
+  var public = List<Text>()
+  for slot, row in @rows {
+    if @listed.get(row.taxon) == :withhold { continue }
+    _ = @ever_public.add(slot)
+    var record = "\"taxon\":\"{row.taxon.text}\",\"date\":\"2026-03-0{row.day}\","
+    if @last_exported.any((_, other) => other.day == row.day and @listed.has(other.taxon)) {
+      south = @first_souths.get_or_insert(slot, row.spot.south)
+      north = if south == "9.7" { "9.8" } else { "10.0" }
+      record += "\"square\":\{\"south\":{south},\"west\":-83.8,\"north\":{north},\"east\":-83.7\}"
+    } else {
+      record += "\"point\":\{\"latitude\":{row.spot.latitude},\"longitude\":-83.750000\}"
+      if row.has_notes { record += `,"locality":"notes"` }
+    }
+
+    public.push("{record}\}")
+  }
+
+  public.sorted()
+}
+
+test "any history of edits and runs matches the model" (first: [Row; 3], runs: [List<Edit>; 4]) {
+  with_portal(() => {
+    var model = Model {}
+    for slot, row in first { model.rows[slot] = row }
+    for edits in runs {
+      for change in edits { model.apply(change) }
+      model.export()
+      publish_all()
+
+      public = Peers.records.values().map(record => Text(record.cut(',').1 else ""))
+      expect public.sorted() == model.publish()
+      expect Peers.ids.size == model.ever_public.size
+    }
+  })
+}
