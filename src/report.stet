@@ -60,9 +60,9 @@ pub fn print_findings(survey: Survey) {
   print_unknown(survey)
   unknown = survey.unknown_ids.size
   public = survey.comparisons.count(one => one.shown is not none) + unknown
-  print(
-    "Checked {public.with_noun("public record", "public records")}: {exposed} exposed, {unknown} unknown, {behind} behind"
-  )
+  tallies = [(exposed, "exposed"), (unknown, "unknown"), (behind, "behind")]
+  totals = tallies.map(((count, word)) => "{count.with_commas()} {word}").join(", ")
+  print("Checked {public.with_noun("public record", "public records")}: {totals}")
 }
 
 fn print_unknown(survey: Survey) {

@@ -1,0 +1,3 @@
+taxon,protection
+Atelopus varius,blur
+Phragmipedium,withhold
