@@ -19,6 +19,22 @@ import ./state
 import ./survey
 import ./table_file
 
+// Nothing that adds detail is sent unless the latest reading of the portal found nothing exposed.
+claim before publish.send_all(_, changes) {
+  last survey.read returned seen
+    and every change in changes { seen.allows(change.public_id, change.record) }
+}
+
+claim never uses portal.Writer.write except [publish.send_all]
+
+// Every reading is compared with the targets that the policy gave.
+claim before survey.read(_, targets) { last policy.targets returned given and given == targets }
+
+// Nothing is sent before the ledger is saved.
+claim before portal.Writer.write(_, _, _) { state.State.save returned _ }
+
+claim never uses network except [portal.Reader.copies, portal.Writer.write]
+
 // Publishes wildlife records to the portal at PORTAL_URL, hiding where sensitive species are.
 data Options {
   sightings: cli.File,       // the database's export of all its sightings, as CSV

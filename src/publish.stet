@@ -61,6 +61,10 @@ const max_calls_at_once = 8
 // Returns a receipt for each change that was sent, in order. One record that fails doesn't hold up
 // the rest, but if a whole batch finds the portal unavailable, the rest would only time out too.
 fn send_all(writer: Writer, changes: [Change]) -> List<Receipt> {
+  claim before Writer.write(_, public_id, sent) {
+    any change in changes { change.public_id == public_id and change.record == sent }
+  }
+
   var receipts = List<Receipt>()
   for batch in changes.chunks(batch_size) {
     answered = tasks.map(batch, max_tasks: max_calls_at_once, change => {

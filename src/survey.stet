@@ -1,8 +1,9 @@
 // One reading of all the public copies, set beside what they should be.
-import ./changes { Change, Comparison, copy_of, is_safe }
+import uuid { Uuid }
+import ./changes { Change, Comparison, adds_nothing, copy_of, is_safe }
 import ./policy { Target }
 import ./portal { Reader }
-import ./record { PublicCopy }
+import ./record { PublicCopy, Record }
 
 pub data Survey {
   comparisons: List<Comparison>,
@@ -32,8 +33,29 @@ fn compare(targets: [Target], copies: Map<Text, PublicCopy>) -> Survey {
 
 fn key_of(target: Target) -> Text { "{target.public_id}" }
 
-pub fn Survey.hiding(self) -> List<Change> { @comparisons.filter_map(one => one.hiding()) }
-pub fn Survey.adding(self) -> List<Change> { @comparisons.filter_map(one => one.adding()) }
+// True if this may be sent now. It has to hide all that its sighting's target does, and unless the
+// whole portal is clear, it can't add anything to what's public under that identifier.
+pub spec fn Survey.allows(self, public_id: Uuid, sent: Record?) -> Bool {
+  any one in @comparisons {
+    one.target.public_id == public_id
+      and is_safe(copy_of(sent), one.target.record)
+      and (adds_nothing(sent, one.shown) or @is_clear())
+  }
+}
+
+pub fn Survey.hiding(self) -> List<Change> {
+  claim every change in result { @allows(change.public_id, change.record) }
+
+  @comparisons.filter_map(one => one.hiding())
+}
+
+pub fn Survey.adding(self) -> List<Change> {
+  claim if @is_clear() {
+    every change in result { @allows(change.public_id, change.record) }
+  }
+
+  @comparisons.filter_map(one => one.adding())
+}
 
 // True if nothing is public that shouldn't be, or that can't be accounted for.
 pub fn Survey.is_clear(self) -> Bool {
