@@ -46,6 +46,9 @@ pub fn Ledger.enroll(edit self, sighting: Sighting, fresh_id: Uuid) {
 // Returns the square to show for an enrolled sighting, which the first call fixes for good.
 pub fn Ledger.pin_square(edit self, sighting: Sighting) -> Square {
   claim @entries.get(sighting.id)?.square == result
+  claim if (old @entries).get(sighting.id)?.square is none {
+    result == grid.square_of(sighting.point)
+  }
 
   edit entry = @entries.get(sighting.id) else panic("the sighting was enrolled")
   square = entry.square else grid.square_of(sighting.point)

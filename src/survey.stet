@@ -15,6 +15,10 @@ pub data Survey {
 pub data Unreadable { why: Text }
 
 pub fn read(reader: Reader, targets: [Target]) -> Survey {
+  claim if succeeds {
+    last Reader.copies returned copies and result == compare(targets, copies)
+  }
+
   compare(targets, reader.copies() catch e { fail Unreadable { why: e.operator_message() } })
 }
 
@@ -23,6 +27,12 @@ fn compare(targets: [Target], copies: Map<Text, PublicCopy>) -> Survey {
   claim every at, target in targets {
     result.comparisons[at] == Comparison { target, shown: copies.get(key_of(target)) }
   }
+
+  claim every id, _ in copies {
+    result.unknown_ids.has(id) == not targets.any(target => key_of(target) == id)
+  }
+
+  claim every id in result.unknown_ids { copies.has(id) }
 
   known = Set.of(targets.map(target => key_of(target)))
   Survey {
