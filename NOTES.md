@@ -15,3 +15,16 @@ SPEC.md is a brief, so these were decided without the owner.
 3. A blurred record always shows the same grid square.
 4. Each sighting keeps exactly one public identifier, through every correction, withdrawal and crash.
 5. A run never says that all is well while a public copy shows what should be hidden.
+
+## Other rules
+- One bad row, in either file, refuses the whole run, since that row may be the one that protects others. So does an id that's used twice.
+- Outings are the same if they differ only in case or spacing. Sighting ids have to match exactly, and a changed id is a new sighting.
+- A listed name covers any identification that has its words, whatever the case, accents, hyphens, subspecies, author or "cf.". If several listings cover it, `withhold` wins.
+- A listing with an author, a subspecies or "spp." is refused, since it could silently cover nothing. A list with just its header is accepted, and unblurs everything.
+- Coordinates are rounded to six places. A point on a border belongs to the square to its north or east.
+- A blurred record still shows its name and its date. No record shows its outing, its database id or any other column.
+- A new name or date counts as adding detail. Taking down old notes or old coordinates counts as hiding it, so a record whose coordinates are corrected is withdrawn, and then published again under the same identifier.
+- A public copy with fields that the tool doesn't know counts as exposed, and is withdrawn and published afresh.
+- A public record that isn't in the ledger is never touched, and holds back every addition. Restore the ledger, or remove that record at the portal.
+- A change that fails doesn't stop the others in its round, unless a whole batch of 64 finds the portal unavailable.
+- The output never has a coordinate or a locality note.
