@@ -25,9 +25,9 @@ pub fn targets(edit ledger: Ledger, sightings: [Sighting], list: SensitiveList) 
   claim keeps_ids_and_squares(old ledger, ledger)
   claim result.size >= sightings.size
   claim every target in result[sightings.size..] { target.record is none }
+  claim every at, sighting in sightings { result[at].sighting_id == sighting.id }
   claim every at, sighting in sightings {
-    result[at].sighting_id == sighting.id
-      and ledger.entries.get(sighting.id)?.public_id == result[at].public_id
+    ledger.entries.get(sighting.id)?.public_id == result[at].public_id
   }
 
   // Only what the list says to withhold is left out.
@@ -59,6 +59,8 @@ fn exported_targets(
   list: SensitiveList,
 ) -> List<Target> {
   claim gives_nothing_away(result, sightings, list)
+  claim result.size == sightings.size
+  claim every at, sighting in sightings { result[at].sighting_id == sighting.id }
 
   outings = sensitive_outings(ledger, sightings, list)
   var found = List<Target>()
